@@ -13,6 +13,10 @@ type Link = email(Value) | phone(Value) | contact(Text)
 // Groups the rows that share an email, a phone or a contact, directly or through other rows. Each
 // group is in the order of the sheet.
 pub fn linked_groups(candidates: [Candidate]) -> List<List<Candidate>> {
+  claim every group in result {
+    group.size > 0 and every member in group { candidates.has(member) }
+  }
+
   var sets = graph.UnionFind.new(), first_with = Map<Link, Size>()
   for candidate in candidates {
     for link in links(candidate) {

@@ -34,6 +34,8 @@ pub table Flaw | message: Str {
   no_key       | "the row has neither an email nor a phone"
 }
 
+pub type Reading = sound(Details) | flawed(Flaw)
+
 pub fn read(text: Str) -> Sheet {
   separator = csv.guess_separator(text)
   leniency = csv.Leniency { quotes: :allow_stray, trim_around_quotes: true, allow_lone_cr: true }
@@ -92,7 +94,13 @@ pub fn Sheet.unused_headings(self) -> List<Text> {
   })
 }
 
-pub fn Sheet.details(self, row: Row, home: CountryCode) -> Details fails Flaw {
+pub fn Sheet.readings(self, home: CountryCode) -> List<Reading> {
+  claim result.size == @rows.size
+
+  @rows.map(row => Reading.sound(@details(row, home)) catch flaw { :flawed(flaw) })
+}
+
+fn Sheet.details(self, row: Row, home: CountryCode) -> Details fails Flaw {
   // An extra cell usually means that a stray comma has pushed the others into the wrong columns.
   if row.cells.size > @headings.size {
     if row.cells[@headings.size..].any(cell => not tidy.is_blank(cell)) { fail Flaw.extra_cells }
