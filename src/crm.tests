@@ -34,3 +34,57 @@ test "a list that can't be finished is a failure, and not a shorter list" {
   second = each(first, web.reply(404), web.reply(200, "<html>"), web.reply(200, `{}`))
   expect contacts_from([first, second]) fails error.Error { .. }
 }
+
+const new_ann = KeyedWrite { key: "a", id: none, fields: Details { email: "ann@x.com" } }
+const bob_moves = KeyedWrite { key: "b", id: "7", fields: Details { company: "Bolt" } }
+
+fn reply_from(replies: List<web.SendResult>, batch: [KeyedWrite] = [new_ann, bob_moves]) -> Reply {
+  with Http = web.FakeHttp { replies } { test_crm().save(batch) }
+}
+
+test "a batch whose reply is lost is sent again as it was, and its results are paired by key" {
+  results =
+    `{"results":[{"key":"b","status":"rejected","error":"locked"},{"key":"a","status":"saved"}]}`
+  var http = web.FakeHttp { replies: [:timed_out, web.reply(503), web.reply(200, results)] }
+  with Http = edit http {
+    expect test_crm().save([new_ann, bob_moves]) == :answered([:saved, :refused("locked")])
+  }
+
+  body = `{"writes":[{"key":"a","fields":{"email":"ann@x.com"}},`
+    + `{"key":"b","id":"7","fields":{"company":"Bolt"}}]}`
+  expect http.sent.map(request => request.body) == List.filled(3, copy body.bytes)
+}
+
+test "a batch that's refused as a whole has failed" {
+  status: u16 = each(400, 409, 413, 422)
+  expect reply_from([web.reply(status)]) == :failed(status)
+}
+
+test "a 500 is the batch's fault only if the server can still be read" {
+  expect reply_from([web.reply(500), web.reply(200)]) == :failed(500)
+  expect reply_from(List.filled(7, web.reply(500))) is :unavailable(_)
+}
+
+test "a status that no row could cause stops the import" {
+  status: u16 = each(301, 401, 403, 404, 429, 503)
+  expect reply_from(List.filled(6, web.reply(status)))
+    == :unavailable("the server answered with status {status}")
+}
+
+test "a lone write has to fail twice" {
+  saved = web.reply(200, `{"results":[{"key":"a","status":"saved"}]}`)
+  expect reply_from([web.reply(400), saved], [new_ann]) == :answered([:saved])
+  expect reply_from([web.reply(400), web.reply(400), saved], [new_ann]) == :failed(400)
+}
+
+test "nothing is believed of an answer that doesn't fit the batch" {
+  second = each(
+    "",
+    `,{"key":"a","status":"saved"}`,
+    `,{"key":"c","status":"saved"}`,
+    `,{"key":"b","status":"queued"}`,
+    `,{"key":"b","status":"rejected"},{"key":"b","status":"saved"}`,
+  )
+  body = `{"results":[{"key":"a","status":"saved"}` + second + `]}`
+  expect reply_from([web.reply(200, body)]) is :unavailable(_)
+}
