@@ -4,6 +4,9 @@ import ./details { Details, Field }
 import ./phone { CountryCode }
 import ./tidy { Value }
 
+// The columns that a file of rejected rows has before the sheet's own.
+pub const note_headings: List<Text> = ["import_row", "import_error"]
+
 // `number` is the one that a spreadsheet shows beside the row, and `cells` are as they were typed.
 pub data Row { number: Size, cells: List<Text> }
 
@@ -36,16 +39,24 @@ pub table Flaw | message: Str {
 
 pub type Reading = sound(Details) | flawed(Flaw)
 
+const leniency = csv.Leniency {
+  quotes: :allow_stray,
+  trim_around_quotes: true,
+  allow_lone_cr: true,
+}
+
 pub fn read(text: Str) -> Sheet {
-  separator = csv.guess_separator(text)
-  leniency = csv.Leniency { quotes: :allow_stray, trim_around_quotes: true, allow_lone_cr: true }
+  separator = find_separator(text)
   repaired = csv.repair(text, separator, leniency)
 
-  var reader = csv.reader(repaired, separator), rows = List<Row>()
+  var reader = csv.reader(repaired, separator), rows = List<Row>(), notes = Set<Size>()
   while reader.next() {
+    if rows.is_empty() { notes = find_note_columns(reader.row) }
+    cells = own_cells(reader.row, notes)
+
     // A spreadsheet saves its empty rows as `,,`, and they aren't anyone's.
-    if reader.row.all(cell => tidy.is_blank(cell)) { continue }
-    rows.push(Row { number: reader.row_number, cells: reader.row })
+    if cells.all(cell => tidy.is_blank(cell)) { continue }
+    rows.push(Row { number: reader.row_number, cells })
   }
 
   if rows.is_empty() { fail Unusable.no_key_column }
@@ -53,6 +64,38 @@ pub fn read(text: Str) -> Sheet {
   while headings.last() is some(heading) and tidy.is_blank(heading) { _ = headings.pop() }
   columns = find_columns(headings)
   Sheet { separator, headings, rows, columns }
+}
+
+// Goes by the headings alone, since the cells below them can mislead `csv.guess_separator`.
+fn find_separator(text: Str) -> csv.Separator {
+  separators: List<csv.Separator> = [',', ';', '\t']
+  separators.max_by(separator => count_known_headings(text, separator))
+    else panic("there are three")
+}
+
+fn count_known_headings(text: Str, separator: csv.Separator) -> Size {
+  repaired = csv.repair(text, separator, leniency)
+  var reader = csv.reader(repaired, separator)
+  while (reader.next() catch _ { false }) {
+    if reader.row.all(cell => tidy.is_blank(cell)) { continue }
+    return reader.row.count(heading => field_named(simplified(heading)) is not none)
+  }
+
+  0
+}
+
+fn find_note_columns(headings: [Text]) -> Set<Size> {
+  Set.of(note_headings.filter_map(heading => headings.find(heading)))
+}
+
+// Leaves out what a file of rejected rows adds: its notes, and the ' that guards a cell.
+fn own_cells(cells: [Text], notes: Set<Size>) -> List<Text> {
+  var kept = List<Text>()
+  for column, cell in cells {
+    if not notes.has(column) { kept.push(csv.unescape_formula(cell)) }
+  }
+
+  kept
 }
 
 fn find_columns(headings: [Text]) -> Map<Field, Size> {

@@ -22,6 +22,9 @@ test "commas, semicolons and tabs all separate cells" {
   expect first_details("email{separator}company\nann@x.com{separator}Acme\n").company == "Acme"
 }
 
+expect read("email;phone;company\n;,\n,\n,a").separator == ';'
+expect read("email\na@x.com; b@x.com").separator == ','
+
 test "rows are numbered as in a spreadsheet, and empty ones are skipped" {
   sheet = read("email,company\na@x.com,\"two\nlines\"\n\n , \nb@x.com,\n")
   expect sheet.rows.map(row => row.number) == [2, 5]
