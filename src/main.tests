@@ -1,0 +1,118 @@
+// These tests run the real main against a fake server, on a simulated disk, network and clock.
+import csv
+import server/scenarios {
+  CommandResult, Peers, peer_address, read_file, run_command, set_peer, write_file,
+}
+import ./fake_crm { FakeCrm, Fields }
+
+with scenarios
+with Peers = FakeCrm {}
+
+const header = "email,phone,first name,company"
+const import_sheet = "sheet.csv --rejects rejects.csv --country-code 1"
+
+fn with_sheet(rows: [Text], story: fn()) {
+  settings: [Str] = ["CRM_URL={peer_address("crm")}", "CRM_TOKEN=test-token"]
+  scenarios.run(main, autostart: false, settings: settings, () => {
+    write_file("sheet.csv", "{header}\n{rows.join("\n")}\n")
+    story()
+  })
+}
+
+// Takes the same cells as a row of the sheet.
+fn contact(row: Str) -> Fields {
+  names = ["email", "phone", "first_name", "company"]
+  var fields = Map<Text, Text>()
+  for column, cell in row.split(',').list() {
+    if not cell.is_empty() { fields[names[column]] = cell }
+  }
+
+  fields
+}
+
+fn seed(rows: [Str]) { Peers.contacts = rows.map(row => contact(row)) }
+
+// Returns the number and the reason of each rejected row.
+fn rejected() -> List<Text> {
+  rows = csv.rows(read_file("rejects.csv") else panic("no file of rejected rows"), ',')
+  rows[1..].map(row => "{row[0]}: {row[1]}")
+}
+
+test "a sheet with every kind of row" {
+  rows: List<Text> = [
+    " ANN@x.com,,,Bolt",
+    "bob@x.com,415.555.0102,,",
+    "dee@x.com,,Dee,",
+    "Dee <dee@x.com>,(415) 555-0104,,Acme",
+    "ann@x.com,4155550103,,Core",
+    "eve@x,,Eve,",
+    "fay@x.com,,Fay,invalid",
+    "gus@x.com,,Gus,poison",
+  ]
+  with_sheet(rows, () => {
+    seed([
+      "ann@x.com,+14155550101,Ann,Acme",
+      "Bob@X.com,(415) 555-0102,Bob,Acme",
+      ",415-555-0103,Cy,",
+    ])
+    expect run_command(import_sheet) == CommandResult {
+      exit_code: 1,
+      stdout: "8 rows: 1 created, 1 updated, 1 unchanged, 1 combined, 4 rejected\n",
+    }
+
+    expect Peers.contacts == [
+      contact("ann@x.com,+14155550101,Ann,Bolt"),
+      contact("Bob@X.com,(415) 555-0102,Bob,Acme"),
+      contact(",415-555-0103,Cy,"),
+      contact("dee@x.com,+14155550104,Dee,Acme"),
+    ]
+    expect rejected() == [
+      "6: ambiguous: matches both contact 0 and contact 2",
+      "7: the email isn't one valid address",
+      "8: the server refused it: no such company",
+      "9: the server refused it without saying why (status 400)",
+    ]
+  })
+}
+
+test "the rejected rows can be corrected and imported" {
+  with_sheet(["ann@x.com,,Ann,", "bob@x,+1 415 555 0102,Bob,"], () => {
+    expect run_command(import_sheet).exit_code == 1
+    write_file("fixed.csv", (read_file("rejects.csv") else "").replace("bob@x", "bob@x.com"))
+    expect run_command("fixed.csv --rejects rejects.csv --country-code 1") == CommandResult {
+      stdout: "1 row: 1 created, 0 updated, 0 unchanged, 0 combined, 0 rejected\n",
+    }
+
+    expect Peers.contacts == [contact("ann@x.com,,Ann,"), contact("bob@x.com,+14155550102,Bob,")]
+    expect rejected() == []
+  })
+}
+
+test "a column that isn't imported is pointed out" {
+  with_sheet([], () => {
+    write_file("sheet.csv", "email,Full name\n")
+    expect run_command(import_sheet) == CommandResult {
+      stdout: "0 rows: 0 created, 0 updated, 0 unchanged, 0 combined, 0 rejected\n",
+      stderr: "import-contacts: the column \"Full name\" isn't imported\n",
+    }
+  })
+}
+
+test "a run that can't start sends nothing" {
+  (command, message) = each(
+    ("sheet.csv --rejects ./sheet.csv --country-code 1", "would overwrite the sheet"),
+    ("sheet.csv --rejects nowhere/rejects.csv --country-code 1", "nothing was imported"),
+    ("missing.csv --rejects rejects.csv --country-code 1", "no such file"),
+    ("names.csv --rejects rejects.csv --country-code 1", "an email or a phone column"),
+    ("latin1.csv --rejects rejects.csv --country-code 1", "UTF-8"),
+    ("sheet.csv --rejects rejects.csv", "--country-code"),
+    ("sheet.csv --rejects rejects.csv --country-code 1 --batch-size 0", "--batch-size"),
+  )
+  with_sheet(["ann@x.com,,,"], () => {
+    write_file("names.csv", "name\nAnn\n")
+    write_file("latin1.csv", concat(["email,company\nann@x.com,Caf", [u8(0xe9)]]))
+    run = run_command(command)
+    expect run.exit_code == 2 and run.stderr.contains(message)
+    expect Peers.batch_sizes == []
+  })
+}
