@@ -1,7 +1,8 @@
 // These tests run the real main against a fake server, on a simulated disk, network and clock.
 import csv
 import server/scenarios {
-  CommandResult, Peers, peer_address, read_file, run_command, set_peer, write_file,
+  CommandResult, PeerResponse, Peers, peer_address, read_file, run_command, set_peer, wait,
+  write_file,
 }
 import ./fake_crm { FakeCrm, Fields }
 
@@ -114,5 +115,81 @@ test "a run that can't start sends nothing" {
     run = run_command(command)
     expect run.exit_code == 2 and run.stderr.contains(message)
     expect Peers.batch_sizes == []
+  })
+}
+
+// ## When things fail
+
+const people: List<Text> = [
+  "a@x.com,,A,", "b@x.com,,B,", "a@x.com,,,Acme", ",+14155550103,C,", "d@x.com,,D,",
+]
+
+test "a batch that fails partway is halved without creating anyone twice" {
+  with_sheet(["a@x.com,,,", "b@x.com,,,", "c@x.com,,,crash", "d@x.com,,,"], () => {
+    expect run_command(import_sheet).stdout
+      == "4 rows: 3 created, 0 updated, 0 unchanged, 0 combined, 1 rejected\n"
+    expect Peers.batch_sizes == [4, 2, 2, 1, 1, 1]
+    expect Peers.contacts.size == 3
+    expect rejected()
+      == ["4: the server fails on this row without saying why (status 500), and may have saved it"]
+  })
+}
+
+test "nothing is sent or written unless the contacts can be listed" {
+  trouble: PeerResponse = each(:down, :stall, :drop, :status(401), :status(500))
+  with_sheet(people, () => {
+    set_peer("crm", trouble)
+    run = run_command(import_sheet)
+    expect run.exit_code == 3 and run.stdout == "" and run.stderr.contains("nothing was imported")
+    expect read_file("rejects.csv") is none
+  })
+}
+
+test "after an outage, the rejected rows finish the job" {
+  with_sheet(people, () => {
+    Peers.batches_until_outage = 1
+    expect run_command("{import_sheet} --batch-size 2") == CommandResult {
+      exit_code: 3,
+      stdout: "5 rows: 2 created, 0 updated, 0 unchanged, 1 combined, 2 rejected\n",
+      stderr: "import-contacts: stopped early, so import the rejected rows again later: "
+        + "\"the server answered with status 503\"\n",
+    }
+
+    Peers.batches_until_outage = none
+    expect run_command("rejects.csv --rejects again.csv --country-code 1").exit_code == 0
+    expect_people_once()
+  })
+}
+
+fn expect_people_once() {
+  expected = ["a@x.com,,A,Acme", "b@x.com,,B,", ",+14155550103,C,", "d@x.com,,D,"]
+  expect Peers.contacts.size == expected.size
+  for row in expected { expect Peers.contacts.has(contact(row)) }
+}
+
+// The user waits for calls that were under way, and imports what came back. If nothing did, the
+// run never began to send.
+fn finish_import() {
+  set_peer("crm", :ok)
+  wait(1m)
+  remaining = if read_file("rejects.csv") is none { "sheet.csv" } else { "rejects.csv" }
+  _ = run_command("{remaining} --rejects again.csv --country-code 1")
+  expect_people_once()
+}
+
+test "whatever fails, kills included, no row is lost and nobody is created twice" {
+  set_time_limit(120s)
+  with_sheet(people + ["p@x.com,,P,poison"], () => {
+    _ = simulate(() => run_command("{import_sheet} --batch-size 4"))
+    finish_import()
+  })
+}
+
+test "with a flaky server, no row is lost and nobody is created twice" {
+  set_time_limit(120s)
+  with_sheet(people + ["p@x.com,,P,poison"], () => {
+    set_peer("crm", :flaky(40))
+    _ = simulate(only: [], () => run_command("{import_sheet} --batch-size 4"))
+    finish_import()
   })
 }
