@@ -193,3 +193,66 @@ test "with a flaky server, no row is lost and nobody is created twice" {
     finish_import()
   })
 }
+
+// ## Generated sheets
+
+// There are few values, so that rows and contacts overlap. 0 is a blank.
+type Choice = Int where 0 <= it <= 3
+data Person { email: Choice, phone: Choice, name: Choice }
+type People = List<Person> where it.size <= 8
+
+// Each row gets its own company, which shows where the row has been applied.
+fn Person.row(self, company: Str) -> Text {
+  email = if @email == 0 { "" } else { "p{@email}@x.com" }
+  phone = if @phone == 0 { "" } else { "+1415555010{@phone}" }
+  name = if @name == 0 { "" } else { "Name{@name}" }
+  "{email},{phone},{name},{company}"
+}
+
+fn Person.is_match(self, other: Person) -> Bool {
+  (@email != 0 and @email == other.email) or (@phone != 0 and @phone == other.phone)
+}
+
+test "any sheet keeps the rules" (saved: People, typed: People) {
+  set_time_limit(120s)
+  before = saved.first_items(3).map(person => contact(person.row("Old")))
+  rows = List.filled_by(typed.size, position => typed[position].row("Row{position + 2}"))
+  with_sheet(rows, () => {
+    Peers.contacts = before
+    summary = run_command("{import_sheet} --batch-size 3").stdout
+    [total, created, updated, unchanged, combined, refused] =
+      summary.words().filter_map(word => word.to_int()) else panic("no summary")
+    after = Peers.contacts
+
+    expect total == rows.size and total == created + updated + unchanged + combined + refused
+    expect created == after.size - before.size
+    expect updated
+      == List.filled_by(before.size, id => after[id] != before[id]).count(is_changed => is_changed)
+    expect refused == rejected().size
+
+    for id, old_contact in before {
+      expect old_contact.all((name, _) => after[id].has(name))
+      if old_contact.get("email") is some(email) { expect after[id].get("email") == email }
+    }
+
+    var accepted = List<Text>()
+    for position, person in typed {
+      is_rejected = rejected().any(line => line.starts_with("{position + 2}:"))
+      if saved.first_items(3).count(other => person.is_match(other)) > 1 { expect is_rejected }
+      if is_rejected {
+        expect not after.any(fields => fields.get("company") == "Row{position + 2}")
+        continue
+      }
+
+      key = if person.email != 0 { "email" } else { "phone" }
+      expect after.count(fields => fields.get(key) == contact(rows[position]).get(key)) == 1
+      accepted.push(rows[position])
+    }
+
+    // The rows that went in have nothing more to do.
+    calls = Peers.batch_sizes.size
+    write_file("sheet.csv", "{header}\n{accepted.join("\n")}\n")
+    expect run_command(import_sheet).exit_code == 0
+    expect Peers.batch_sizes.size == calls
+  })
+}
