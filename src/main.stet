@@ -139,6 +139,7 @@ fn report(options: Options, source: Sheet, results: [Outcome], stopped_by: Text?
 }
 
 fn summary(rows: Size, counts: Counts) -> Text {
-  "{rows.with_noun("row", "rows")}: {counts.created} created, {counts.updated} updated, "
+  noun = if rows == 1 { "row" } else { "rows" }
+  "{rows} {noun}: {counts.created} created, {counts.updated} updated, "
     + "{counts.unchanged} unchanged, {counts.combined} combined, {counts.rejected} rejected"
 }
