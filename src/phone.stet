@@ -33,21 +33,44 @@ fn split_extension(text: Str) -> (Str, Str?)? {
 const before_extension = ascii_set(" ,;")
 
 fn international_digits(number: Str, home: CountryCode) -> Text? {
-  // In +44 (0)20 7946 0000, the 0 is only dialed at home.
-  from_abroad = number.replace("(0)", "")
-  if from_abroad.trim_prefix("(").strip_prefix("+") is some(rest) { return digits_of(rest) }
-
-  dialed = try digits_of(from_abroad)
-  if dialed.strip_prefix(if home == 1 { "011" } else { "00" }) is some(rest) { return "{rest}" }
+  if number.trim_prefix("(").strip_prefix("+") is some(rest) {
+    return without_stray_zero(try digits_of(rest))
+  }
 
   digits = try digits_of(number)
-  "{home}{try national_digits(digits, home)}"
+  if digits.strip_prefix(if home == 1 { "011" } else { "00" }) is some(rest) {
+    return without_stray_zero(rest)
+  }
+
+  without_stray_zero("{home}{try national_digits(digits, home)}")
+}
+
+// In +44 (0)20 7946 0000 or +44 020 7946 0000, the 0 after the country's code is only dialed at
+// home.
+fn without_stray_zero(digits: Str) -> Text? {
+  code = digits.first_bytes(code_size(try digits.first_bytes(2).to_int()))
+  country = try CountryCode.of(try code.to_int())
+  rest = digits.trim_prefix(code)
+  if not rest.starts_with("0") or keeps_leading_zero(country) { return digits }
+
+  national = rest.trim_prefix(trunk_prefix(country))
+  if national.starts_with("0") { none } else { "{code}{national}" }
+}
+
+// How many digits a country's code has, going by the first two of the number.
+table code_size(first_two: Int) -> Size {
+  10..=19 or 70..=79                         => 1
+  20 or 27 or 30..=34 or 36 or 39..=41 or 43..=49 => 2
+  51..=58 or 60..=66 or 81 or 82 or 84 or 86 => 2
+  90..=95 or 98                              => 2
+  else                                       => 3
 }
 
 // The digits begin with the country's code.
 fn is_possible(digits: Str) -> Bool {
-  // A North American number has ten digits after its 1, and no area code begins with 0 or 1.
+  // Ten digits follow a 1 or a 7, and no North American area code begins with 0 or 1.
   if digits.starts_with("1") { return digits.size == 11 and digits[1] >= '2' }
+  if digits.starts_with("7") { return digits.size == 11 }
   min_digits <= digits.size <= max_digits and not digits.starts_with("0")
 }
 

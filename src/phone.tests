@@ -20,6 +20,7 @@ test "a British number has one spelling" {
     "2079460000",
     "+44 20 7946 0000",
     "+44 (0)20 7946 0000",
+    "+44 020 7946 0000",
     "0044 (0)20 7946 0000",
   )
   expect international(cell, 44) == "+442079460000"
@@ -30,6 +31,9 @@ expect international("+1 415 555 0100", 44) == "+14155550100"
 expect international("06 6988 4857", 39) == "+390669884857"
 expect international("06 1 234 5678", 36) == "+3612345678"
 expect international("8 495 123-45-67", 7) == "+74951234567"
+expect international("812 123-45-67", 7) is none
+expect international("+353 01 234 5678", 1) == "+35312345678"
+expect international("+39 (0)6 6988 4857", 1) == "+390669884857"
 expect international("612 34 56 78", 34) == "+34612345678"
 
 test "an extension is part of the number" {
