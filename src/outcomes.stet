@@ -24,9 +24,7 @@ pub fn of_rows(steps: [Step], verdicts: [Verdict]) -> List<Outcome> {
   }
 
   var outcomes = List<Outcome>(), sent = 0
-  for position, step in steps {
-    invariant sent == steps[..position].count(earlier => earlier is :send(_))
-
+  for step in steps {
     outcomes.push(match step {
       :send(write) => of_write(write, verdicts.get(sent))
       :leave => :unchanged

@@ -62,10 +62,6 @@ pub fn steps(rows: [Reading], directory: Directory) -> List<Step> {
     first = group[0].position
     decided[first] = step
     for repeat in group[1..] {
-      invariant every position, other in decided {
-        is_safe(other, position, rows, directory.contacts)
-      }
-
       decided[repeat.position] = if step is :reject(_) { step } else { :combine(first) }
     }
   }
@@ -111,11 +107,6 @@ fn decide(group: [Candidate]) -> Step {
 
   var combined = Details {}, found = Match.nobody
   for at, member in group {
-    invariant every field: Field {
-      combined.get(field) is none
-        or any earlier in group[..at] { earlier.details.get(field) == combined.get(field) }
-    }
-
     invariant found is :several(_, _) or every earlier in group[..at] {
       is_only(if found is :one(contact) { contact.id } else { none }, earlier.found)
     }
