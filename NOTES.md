@@ -4,6 +4,8 @@
 - **Which server is it?** SPEC.md names no API, so README.md sets out a small one. It leans on one
   promise: the server applies a write's key at most once. Without that, halving a batch that failed
   partway could create a person twice.
+- **Can two people import at once?** Assumed not. Both runs could take the same person to be new, and
+  only the server could refuse the second.
 - **How is a row counted when the server stops answering?** None of the five counts fits. It's
   counted as rejected, with a reason that says it may have been saved, and the run exits with 3.
 - **Does a shared phone number make two rows one person?** Colleagues share switchboards, so not if

@@ -49,7 +49,7 @@ fn main() -> u8 {
 
 fn run(options: Options) -> Exit fails Failure {
   // Nothing is sent until there's a file to give the rows back in.
-  claim before deliver(_, _, _) { save_rejects returned _ }
+  claim before Crm.save(_, _) { save_rejects returned _ }
 
   server = connect()
   source = read_sheet(options)
